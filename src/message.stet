@@ -19,6 +19,9 @@ pub fn parse(line: [u8]) -> Message {
   Message { kind: :alert, record: record.parse(words) }
 }
 
+// The alert that this message cancels, or the message itself if it's an alert.
+pub fn Message.alert(self) -> Message { Message { kind: :alert, record: @record } }
+
 pub fn Message.line(self) -> Text {
   match @kind {
     :alert => @record.line()
