@@ -1,0 +1,134 @@
+// Takes the operator's lines, and submits their messages one at a time. With several in flight, the
+// network would decide the order in which they reached the relay.
+import backoff
+import system
+import tasks
+import ./message { Message }
+import ./outbox { Answer, Outbox }
+import ./pace { Limit, Pace }
+import ./relay { Relay, Reply }
+import ./watch_log { Entry, Event, WatchLog }
+
+// The waits after a deferral are short, because a distress message may be waiting too.
+const first_retry_delay = 1s
+const max_retry_delay = 8s
+
+pub unique type Station {
+  outbox: Outbox,
+  pace: Pace,
+  log: WatchLog,
+  paused_until: MonotonicTime = MonotonicTime.distant_past(),
+  deferrals_in_a_row: Int = 0,
+  line_number: Int = 0,
+  // Whether any message was refused, rejected or withdrawn.
+  pub readonly has_failures: Bool = false,
+}
+
+pub fn open(log_path: Path, limit: Limit) -> Station {
+  Station { outbox: Outbox.new(), pace: Pace.new(limit), log: watch_log.open(log_path) }
+}
+
+// Returns when every message has been answered or withdrawn. It fails if it's canceled, or if the
+// log can't be written.
+pub fn Station.run(edit self, input: [u8]) {
+  for line in input.split('\n') { @file(line) }
+
+  while @outbox.next() is some(message) {
+    if @delay(Clock.monotonic()) is some(delay) {
+      if tasks.sleep(delay) is not :woke { fail Canceled {} }
+    } else {
+      @submit(message)
+    }
+  }
+
+  @withdraw_unmatched()
+}
+
+pub data Canceled {}
+
+fn Station.file(edit self, line: [u8]) {
+  @line_number += 1
+  if line.trim().is_empty() { return }
+  filed = message.parse(line) catch fault {
+    @has_failures = true
+    Log.line("line {@line_number}: refused: {system.unquoted_line(fault.reason)}")
+    return
+  }
+
+  match @outbox.file(filed) {
+    :queued => @tell("queued")
+    :held => @tell("held until its alert is filed and acknowledged")
+    :withdrawn => @withdraw(filed, alert_was_rejected)
+    :already_waiting => @tell("already waiting")
+    :already(:acknowledged) => @tell("already acknowledged")
+    :already(:rejected) => {
+      @has_failures = true
+      @tell("already rejected")
+    }
+  }
+}
+
+fn Station.tell(self, news: Str) { Console.print("line {@line_number}: {news}") }
+
+// Returns how long the next submission has to wait, or none if it may start now.
+fn Station.delay(self, now: MonotonicTime) -> Duration? {
+  if now < @paused_until { @paused_until - now } else { @pace.delay(now) }
+}
+
+fn Station.submit(edit self, message: Message) {
+  @report(:submitting, message)
+  reply = match Relay.submit(message) {
+    :ok(reply) => reply
+    :timed_out | :canceled | :malformed => Reply.deferred("the call was interrupted", 0s)
+  }
+
+  @pace.count(Clock.monotonic())
+  match reply {
+    :acknowledged(receipt) => @settle(message, :acknowledged, receipt)
+    :rejected(reason) => @settle(message, :rejected, reason)
+    :deferred(why, pause) => @defer(message, why, pause)
+  }
+}
+
+fn Station.settle(edit self, message: Message, answer: Answer, detail: Str) {
+  @deferrals_in_a_row = 0
+  withdrawn = @outbox.settle(message, answer)
+  match answer {
+    :acknowledged => @report(:acknowledged, message, detail)
+    :rejected => {
+      @has_failures = true
+      @report(:rejected, message, detail)
+    }
+  }
+
+  if withdrawn is some(cancellation) { @withdraw(cancellation, alert_was_rejected) }
+}
+
+// The pause holds back every message, or a less urgent one would overtake this one.
+fn Station.defer(edit self, message: Message, why: Str, asked: Duration) {
+  @deferrals_in_a_row += 1
+  pause = max(asked, backoff.delay_after(@deferrals_in_a_row, first_retry_delay, max_retry_delay))
+  @paused_until = Clock.monotonic() + pause
+  @report(:deferred, message, "{why}; pausing for {pause}")
+}
+
+const alert_was_rejected = "its alert was rejected"
+
+fn Station.withdraw(edit self, cancellation: Message, reason: Str) {
+  @has_failures = true
+  @report(:withdrawn, cancellation, reason)
+}
+
+// Once nothing can be submitted, all that's left are cancellations of alerts that never came.
+fn Station.withdraw_unmatched(edit self) {
+  for cancellation in @outbox.waiting.keys() {
+    @withdraw(cancellation, "its alert was never filed")
+  }
+}
+
+// Writes an entry to the log, and shows it to the operator.
+fn Station.report(edit self, event: Event, message: Message, detail: Str = "") {
+  entry = Entry { at: Clock.now(), event, message, detail }
+  @log.write(entry)
+  Console.print(entry.line())
+}
