@@ -31,7 +31,7 @@ pub fn open(log_path: Path, limit: Limit) -> Station {
 // Returns when every message has been answered or withdrawn. It fails if it's canceled, or if the
 // log can't be written.
 pub fn Station.run(edit self, input: [u8]) {
-  for line in input.split('\n') { @file(line) }
+  for line in (input.strip_prefix("\u{feff}") else input).split('\n') { @file(line) }
 
   while @outbox.next() is some(message) {
     if @delay(Clock.monotonic()) is some(delay) {
