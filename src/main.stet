@@ -6,6 +6,7 @@ import client
 import error
 import io
 import settings
+import ./input
 import ./pace
 import ./relay { HttpRelay, Relay }
 import ./station { Station }
@@ -46,12 +47,17 @@ fn open_station(options: Options) -> Station {
 
 fn run(options: Options) -> Outcome {
   provider = configured_relay(options.timeout)
-  input = io.reader_or_stdin(options.file?.path()).read_all()
+  var operator = if options.file is some(file) {
+    input.whole(io.reader(file.path()).read_all())
+  } else {
+    input.live()
+  }
+
   var watch = open_station(options)
 
   // The station reports each failed call itself.
   with Http = client.new_pool(quiet: true), Relay = provider {
-    watch.run(input) catch e {
+    watch.run(edit operator) catch e {
       Log.line("coastal-relay: stopped: {e}")
       return :stopped
     }

@@ -3,8 +3,9 @@
 import backoff
 import system
 import tasks
+import ./input { Input, Line }
 import ./message { Message }
-import ./outbox { Answer, Outbox }
+import ./outbox { Answer, Filing, Outbox }
 import ./pace { Limit, Pace }
 import ./relay { Relay, Reply }
 import ./watch_log { Entry, Event, WatchLog }
@@ -19,7 +20,6 @@ pub unique type Station {
   log: WatchLog,
   paused_until: MonotonicTime = MonotonicTime.distant_past(),
   deferrals_in_a_row: Int = 0,
-  line_number: Int = 0,
   // Whether any message was refused, rejected or withdrawn.
   pub readonly has_failures: Bool = false,
 }
@@ -28,16 +28,22 @@ pub fn open(log_path: Path, limit: Limit) -> Station {
   Station { outbox: Outbox.new(), pace: Pace.new(limit), log: watch_log.open(log_path) }
 }
 
-// Returns when every message has been answered or withdrawn. It fails if it's canceled, or if the
-// log can't be written.
-pub fn Station.run(edit self, input: [u8]) {
-  for line in (input.strip_prefix("\u{feff}") else input).split('\n') { @file(line) }
+// Returns when the input has ended, and every message has been answered or withdrawn. It fails if
+// it's canceled, or if the log can't be written.
+pub fn Station.run(edit self, edit operator: Input) {
+  var patience = 0s
+  loop {
+    // The choice is made afresh after every wait, so a late message can still go first.
+    @take_lines(edit operator, patience)
+    if tasks.is_canceled() { fail Canceled {} }
 
-  while @outbox.next() is some(message) {
-    if @delay(Clock.monotonic()) is some(delay) {
-      if tasks.sleep(delay) is not :woke { fail Canceled {} }
+    if @outbox.next() is some(message) {
+      delay = @delay(Clock.monotonic())
+      if delay is none { @submit(message) }
+      patience = delay else 0s
     } else {
-      @submit(message)
+      if operator.has_ended { break }
+      patience = forever
     }
   }
 
@@ -46,29 +52,38 @@ pub fn Station.run(edit self, input: [u8]) {
 
 pub data Canceled {}
 
-fn Station.file(edit self, line: [u8]) {
-  @line_number += 1
-  if line.trim().is_empty() { return }
-  filed = message.parse(line) catch fault {
+// If the input breaks, the messages that have come so far are still submitted.
+fn Station.take_lines(edit self, edit operator: Input, patience: Duration) {
+  operator.wait(patience) catch _ {
     @has_failures = true
-    Log.line("line {@line_number}: refused: {system.unquoted_line(fault.reason)}")
+    Log.line("standard input can't be read, so no more messages will be taken")
+  }
+
+  while operator.next_line() is some(line) { @file(line) }
+}
+
+fn Station.file(edit self, line: Line) {
+  if line.bytes.trim().is_empty() { return }
+  filed = message.parse(line.bytes) catch fault {
+    @has_failures = true
+    Log.line("line {line.number}: refused: {system.unquoted_line(fault.reason)}")
     return
   }
 
-  match @outbox.file(filed) {
-    :queued => @tell("queued")
-    :held => @tell("held until its alert is filed and acknowledged")
-    :withdrawn => @withdraw(filed, alert_was_rejected)
-    :already_waiting => @tell("already waiting")
-    :already(:acknowledged) => @tell("already acknowledged")
-    :already(:rejected) => {
-      @has_failures = true
-      @tell("already rejected")
-    }
-  }
+  filing = @outbox.file(filed)
+  Console.print("line {line.number}: {describe(filing)}")
+  if filing is :already(:rejected) { @has_failures = true }
+  if filing is :withdrawn { @withdraw(filed, alert_was_rejected) }
 }
 
-fn Station.tell(self, news: Str) { Console.print("line {@line_number}: {news}") }
+table describe(filing: Filing) -> Str {
+  :queued                 => "queued"
+  :held                   => "held until its alert is filed and acknowledged"
+  :withdrawn              => "withdrawn"
+  :already_waiting        => "already waiting"
+  :already(:acknowledged) => "already acknowledged"
+  :already(:rejected)     => "already rejected"
+}
 
 // Returns how long the next submission has to wait, or none if it may start now.
 fn Station.delay(self, now: MonotonicTime) -> Duration? {

@@ -2,14 +2,14 @@
 import client
 import fake_net
 import io
-import system { FakeDisk }
+import system { FakeDisk, FakeStdin }
 import test_peers { Step, response_steps, with_peers }
 import ./message { Kind }
 import ./record { Category }
 import ./samples { alert, cancel }
 
 with fake_net, Http = client.new_pool(quiet: true), Fs, Disk, FileInfo, FileControl = FakeDisk.new()
-with Relay = relay.at("http://relay:80", 30s)
+with Relay = relay.at("http://relay:80", 30s), Stdin = FakeStdin.new("")
 
 // What the relay does with a request. Once its script runs out, it acknowledges at once.
 type Move = acknowledge(after_seconds: Seconds) | reject | pause(Seconds) | break_down | hang_up
@@ -35,7 +35,7 @@ data Watch { seconds: List<Int>, has_failures: Bool }
 
 fn run_watch(messages: [Message], limit: Limit, script: [Move] = []) -> Watch {
   var arrivals = List<Int>()
-  input = messages.map(message => message.line()).join("\n")
+  for message in messages { Stdin.input.extend("{message.line()}\n") }
   outcome = with_peers(
     24h,
     [test_peers.Server { port: 80 }],
@@ -46,8 +46,8 @@ fn run_watch(messages: [Message], limit: Limit, script: [Move] = []) -> Watch {
       steps_of(script.get(arrivals.size - 1) else :acknowledge(0))
     },
     () => {
-      var station = open("watch.log", limit)
-      station.run(input)
+      var station = open("watch.log", limit), operator = input.live()
+      station.run(edit operator)
       station.has_failures
     } catch _ {
       panic("the run failed")
@@ -123,6 +123,52 @@ test "nothing is submitted during a pause that the relay asks for" {
 
 test "a resubmission counts against the limit" {
   expect run_watch([alert(1, :distress)], 1, [:break_down]).seconds == [0, 61]
+}
+
+fn file_later(delay: Duration, message: Message) { Stdin.after(delay, "{message.line()}\n") }
+
+test "a distress message that comes during a wait takes the next turn" {
+  (first, second, distress) = (alert(1, :safety), alert(2, :safety), alert(3, :distress, 59))
+  file_later(60s, distress)
+  expect run_watch([first, second], 1).seconds == [0, 61, 122]
+  expect submitted() == [first, distress, second]
+}
+
+test "a distress message goes before the resubmission of a less urgent one" {
+  (safety, distress) = (alert(1, :safety), alert(2, :distress))
+  file_later(5s, distress)
+  _ = run_watch([safety], 10, [each(Move.pause(20), :acknowledge(45))])
+  expect submitted() == [safety, distress, safety]
+}
+
+test "lines that come in one burst are ordered together, even if they come in pieces" {
+  (safety, distress) = (alert(1, :safety), alert(2, :distress))
+  Stdin.after(20ms, distress.line()[..20])
+  Stdin.after(40ms, "{distress.line()[20..]}\n")
+  _ = run_watch([safety], 10)
+  expect submitted() == [distress, safety]
+}
+
+test "input that never falls silent doesn't hold up a message" {
+  for at in 1..200 { Stdin.after(20ms * at, "\n") }
+  expect run_watch([alert(1, :distress)], 10).seconds == [1]
+}
+
+test "a cancellation can be filed while its alert is in flight, or long after" {
+  (false_alert, seconds) = (alert(1, :distress), each(5, 3600))
+  file_later(1s * seconds, cancel(false_alert))
+  if each(true, false) {
+    expect run_watch([false_alert], 10, [:acknowledge(20)]).seconds == [0, max(20, seconds)]
+  } else {
+    expect run_watch([false_alert], 10, [:reject]) == Watch { seconds: [0], has_failures: true }
+    expect logged(:withdrawn) == ["CANCEL {false_alert.line()} | its alert was rejected"]
+  }
+}
+
+test "if the input breaks, what has come is still submitted" {
+  Stdin.read.answer_next(:ok(copy "{alert(1, :distress).line()}\n".bytes))
+  Stdin.read.answer_next(:malformed)
+  expect run_watch([], 10) == Watch { seconds: [0], has_failures: true }
 }
 
 type Small = u8 where it <= 1
