@@ -1,6 +1,7 @@
 // These tests run the real main against a fake relay, on a simulated disk, network and clock.
+import tasks
 import server/scenarios {
-  CommandResult, FakeResponse, PeerRequest, Peers, peer_address, read_file, run_command,
+  CommandResult, FakeResponse, PeerRequest, Peers, checkpoint, peer_address, read_file, run_command,
 }
 import ./message { Message }
 import ./samples { alert, cancel }
@@ -12,15 +13,12 @@ const limit = 2
 const flags = "--limit {limit} --log watch.log"
 
 // A relay that rejects the alerts of one vessel, and acknowledges all else.
-shared type FakeRelay { received: List<Text> = [], arrivals: List<Moment> = [] }
+shared type FakeRelay { received: List<Text> = [] }
 
 const unknown_vessel = "232001239"
 
 FakeRelay is Peers {
   fn respond(edit self, request: PeerRequest) -> FakeResponse {
-    expect @arrivals.count(earlier => request.at - earlier <= 1m) < limit
-    @arrivals.push(request.at)
-
     vessel = request.text_at("vessel")
     if request.route == ["POST", "cancellations"] {
       expect @received.has("alerts {vessel}") and vessel != unknown_vessel
@@ -42,7 +40,15 @@ fn lines(messages: [Message]) -> Text { messages.map(message => "{message.line()
 // Runs a test's commands on a machine whose file `inbox` has this text.
 fn with_inbox(inbox: Str, scene: fn()) {
   variables: [Str] = ["RELAY_URL={peer_address("relay")}"]
-  scenarios.run(main, autostart: false, settings: variables, files: [("inbox", inbox)], scene)
+  scenarios.run(main, autostart: false, settings: variables, files: [("inbox", inbox)], () => {
+    since = checkpoint()
+    scene()
+
+    // The limit is on when calls arrive. The fake can't check that, since a fault can make it act
+    // on a call long afterward.
+    arrivals = since.outgoing_calls("POST").map(call => call.at).sorted()
+    for at in limit..arrivals.size { expect arrivals[at] - arrivals[at - limit] > 60_000 }
+  })
 }
 
 // The log's lines, without their times.
@@ -105,5 +111,51 @@ test "nothing is submitted if the run can't start" {
     run = run_command(arguments)
     expect run.exit_code == 2 and run.stderr.contains(complaint)
     expect Peers.received.is_empty()
+  })
+}
+
+test "a later run keeps to the same limit, and submits nothing twice" {
+  with_inbox(lines([alert(1, :safety), alert(2, :safety)]), () => {
+    expect run_command("inbox {flags}").exit_code == 0
+    expect run_command("inbox {flags}")
+      == CommandResult { stdout: "line 1: already acknowledged\nline 2: already acknowledged\n" }
+    start = Clock.monotonic()
+    expect run_command(flags, lines([alert(3, :distress)])).exit_code == 0
+    expect Peers.received.size == 3 and 1m < Clock.monotonic() - start < 62s
+  })
+}
+
+test "a later run can cancel an acknowledged alert, but not a rejected one" {
+  with_inbox(lines([alert(1, :distress), alert(9, :distress)]), () => {
+    _ = run_command("inbox {flags}")
+    expect run_command(flags, lines([cancel(alert(1, :distress))])).exit_code == 0
+    expect run_command(flags, lines([cancel(alert(9, :distress))])).exit_code == 1
+    expect log_entries().last()
+      == "withdrawn {cancel(alert(9, :distress)).line()} | its alert was rejected"
+    expect run_command(flags, lines([alert(9, :distress)]))
+      == CommandResult { exit_code: 1, stdout: "line 1: already rejected\n" }
+    expect Peers.received == ["alerts 232001231", "alerts 232001239", "cancellations 232001231"]
+  })
+}
+
+test "of runs that start at once, one gets the log and the others are refused" {
+  with_inbox(lines([alert(1, :safety), alert(2, :safety), alert(3, :safety)]), () => {
+    runs = simulate(only: [], () => tasks.map_index(3, _ => run_command("inbox {flags}")))
+    expect runs.map(run => run.exit_code).sorted() == [0, 2, 2]
+    expect runs.count(run => run.stderr.contains("another run is using the log")) == 2
+    expect Peers.received.size == 3
+  })
+}
+
+// The fake relay checks the limit and the order of cancellations at each call.
+test "whatever fails, running again finishes the job" {
+  messages = [cancel(alert(1, :distress)), alert(2, :safety), alert(1, :distress)]
+  with_inbox(lines(messages), () => {
+    _ = simulate(() => run_command("inbox {flags}"))
+    expect run_command("inbox {flags}").exit_code == 0
+    expect Peers.received.has("cancellations 232001231") and Peers.received.has("alerts 232001232")
+    for message in messages {
+      expect log_entries().has("acknowledged {message.line()} | R-1")
+    }
   })
 }

@@ -3,6 +3,7 @@
 import backoff
 import system
 import tasks
+import ./history { History }
 import ./input { Input, Line }
 import ./message { Message }
 import ./outbox { Answer, Filing, Outbox }
@@ -25,7 +26,11 @@ pub unique type Station {
 }
 
 pub fn open(log_path: Path, limit: Limit) -> Station {
-  Station { outbox: Outbox.new(), pace: Pace.new(limit), log: watch_log.open(log_path) }
+  log = watch_log.open(log_path)
+  var past = History.new()
+  log.each_entry(entry => past.add(entry))
+  resumed = past.pace(limit, Clock.now(), Clock.monotonic())
+  Station { outbox: past.outbox, pace: resumed, log }
 }
 
 // Returns when the input has ended, and every message has been answered or withdrawn. It fails if
@@ -91,6 +96,7 @@ fn Station.delay(self, now: MonotonicTime) -> Duration? {
 }
 
 fn Station.submit(edit self, message: Message) {
+  // This is logged first, so that the next run counts it even if this one is killed.
   @report(:submitting, message)
   reply = match Relay.submit(message) {
     :ok(reply) => reply

@@ -17,6 +17,19 @@ pub fn Entry.line(self) -> Text {
   if @detail.is_empty() { fields } else { "{fields} | {printf.replace_control_chars(@detail)}" }
 }
 
+// Returns none if the line isn't an entry.
+fn parse_entry(line: [u8]) -> Entry? {
+  (fields, detail) = (try line.utf8()).cut_text(" | ")
+  (stamp, some(rest)) = fields.cut(' ') else return none
+  (event, some(filed)) = rest.cut(' ') else return none
+  Entry {
+    at: try time.parse(stamp),
+    event: try Event.from_name(event),
+    message: message.parse(filed) catch _ { return none },
+    detail: detail else "",
+  }
+}
+
 // An open log is locked, since two runs at once couldn't keep to one order or one limit.
 pub unique type WatchLog { appender: io.Appender }
 
@@ -29,6 +42,8 @@ pub fn open(path: Path) -> WatchLog {
     appender.add("\n")
   }
 
+  // This run will rely on the last entry, which a run that was killed may not have synced.
+  appender.sync()
   WatchLog { appender }
 }
 
@@ -36,4 +51,18 @@ pub fn open(path: Path) -> WatchLog {
 pub fn WatchLog.write(edit self, entry: Entry) {
   @appender.add("{entry.line()}\n")
   @appender.sync()
+}
+
+// Passes on each entry, oldest first. A damaged line is reported and passed over, since it mustn't
+// keep a distress message from going out.
+pub fn WatchLog.each_entry(self, visit: fn(Entry)) {
+  var line_number = 0
+  @appender.file.each_line(line => {
+    line_number += 1
+    if parse_entry(line) is some(entry) {
+      visit(entry)
+    } else {
+      Log.line("line {line_number} of the log is damaged, and was ignored")
+    }
+  })
 }

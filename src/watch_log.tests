@@ -1,5 +1,5 @@
 import system { FakeDisk }
-import ./samples { alert }
+import ./samples { alert, cancel }
 
 with Fs, Disk, FileInfo, FileControl = FakeDisk.new()
 
@@ -26,4 +26,17 @@ test "a receipt can't forge a line or control the terminal" {
 test "a log that's in use can't be opened" {
   _first = open("watch.log")
   expect open("watch.log") fails io.Error { reason: :busy, .. }
+}
+
+test "entries are read back, and a damaged line is passed over" (
+  event: Event,
+  is_cancellation: Bool,
+) {
+  message = if is_cancellation { cancel(alert(1, :safety)) } else { alert(1, :safety) }
+  entry = Entry { at: Moment.from_ms(1234), event, message, detail: each("", "R-1", "a | b") }
+  io.save("watch.log", "{fields[..fields.size - 1]}\n")
+  var log = open("watch.log"), entries = List<Entry>()
+  log.write(entry)
+  log.each_entry(found => entries.push(found))
+  expect entries == [entry]
 }
