@@ -6,6 +6,8 @@ import client
 import error
 import io
 import settings
+import sockets
+import system
 import ./input
 import ./pace
 import ./relay { HttpRelay, Relay }
@@ -58,7 +60,16 @@ fn run(options: Options) -> Outcome {
   // The station reports each failed call itself.
   with Http = client.new_pool(quiet: true), Relay = provider {
     watch.run(edit operator) catch e {
-      Log.line("coastal-relay: stopped: {e}")
+      match e {
+        station.Canceled(_) => Log.line("coastal-relay: stopped")
+        io.Error(cause) =>
+          Log.line("coastal-relay: stopped, since the log can't be written: {cause}")
+      }
+
+      for message in watch.unfinished() {
+        Log.line("unfinished: {system.unquoted_line(message.line())}")
+      }
+
       return :stopped
     }
   }
@@ -68,9 +79,10 @@ fn run(options: Options) -> Outcome {
 
 fn main() -> u8 {
   options = cli.read<Options>("coastal-relay") catch e { return cli.report(e) }
-  outcome = run(options) catch e {
+  (outcome, received) = sockets.until_signal([:int, :term, :hup], 5s, () => run(options)) catch e {
     return io.report(Outcome.not_started.exit_code, "coastal-relay: {e}")
   }
 
+  if received is some(signal) { Signals.exit_with_signal(signal) }
   outcome.exit_code
 }

@@ -1,7 +1,9 @@
 // These tests run the real main against a fake relay, on a simulated disk, network and clock.
 import tasks
+import unix
 import server/scenarios {
-  CommandResult, FakeResponse, PeerRequest, Peers, checkpoint, peer_address, read_file, run_command,
+  CommandResult, FakeResponse, PeerRequest, Peers, checkpoint, main_host, peer_address, read_file,
+  run_command, set_peer, start_command, wait,
 }
 import ./message { Message }
 import ./samples { alert, cancel }
@@ -157,5 +159,43 @@ test "whatever fails, running again finishes the job" {
     for message in messages {
       expect log_entries().has("acknowledged {message.line()} | R-1")
     }
+  })
+}
+
+test "a signal stops the run, and lists what's unfinished" {
+  (signal, exit_code) = each((unix.SignalKind.int, 130), (:term, 143), (:hup, 129))
+  with_inbox("", () => {
+    process = start_command(flags)
+    process.type_text(lines([alert(1, :safety), alert(2, :distress), alert(3, :urgency)]))
+    wait(10s)
+    process.signal(signal)
+    expect process.wait_for_exit(1s) == exit_code
+    expect process.stderr() == "coastal-relay: stopped\nunfinished: {alert(1, :safety).line()}\n"
+  })
+}
+
+test "a submission that a signal cuts off is logged, and is unfinished" {
+  message = alert(1, :distress)
+  with_inbox(lines([message]), () => {
+    set_peer("relay", :stall)
+    process = start_command("inbox {flags}")
+    wait(10s)
+    process.signal(:int)
+    expect process.wait_for_exit(1s) == 130
+    expect process.stderr() == "coastal-relay: stopped\nunfinished: {message.line()}\n"
+    expect log_entries().size == 2 and log_entries()[1].starts_with("deferred {message.line()} | ")
+  })
+}
+
+test "if the log can't be written, the run stops and lists what's unfinished" {
+  message = alert(1, :distress)
+  with_inbox(lines([message]), () => {
+    // The disk fills either before the submission, or before its acknowledgment is logged.
+    submissions = each(0, 1)
+    main_host().edit_disk(disk => disk.max_file_size = 10 + 100 * submissions)
+    run = run_command("inbox {flags}")
+    expect run.exit_code == 3 and run.stderr.contains("the log can't be written")
+    expect run.stderr.ends_with("\nunfinished: {message.line()}\n")
+    expect Peers.received.size == submissions
   })
 }

@@ -57,6 +57,9 @@ pub fn Station.run(edit self, edit operator: Input) {
 
 pub data Canceled {}
 
+// The messages that have to be filed again if the run stops now.
+pub fn Station.unfinished(self) -> List<Message> { @outbox.waiting.keys() }
+
 // If the input breaks, the messages that have come so far are still submitted.
 fn Station.take_lines(edit self, edit operator: Input, patience: Duration) {
   operator.wait(patience) catch _ {
@@ -113,7 +116,8 @@ fn Station.submit(edit self, message: Message) {
 
 fn Station.settle(edit self, message: Message, answer: Answer, detail: Str) {
   @deferrals_in_a_row = 0
-  withdrawn = @outbox.settle(message, answer)
+
+  // The log comes first, so a message whose answer can't be logged is still listed as unfinished.
   match answer {
     :acknowledged => @report(:acknowledged, message, detail)
     :rejected => {
@@ -122,7 +126,9 @@ fn Station.settle(edit self, message: Message, answer: Answer, detail: Str) {
     }
   }
 
-  if withdrawn is some(cancellation) { @withdraw(cancellation, alert_was_rejected) }
+  if @outbox.settle(message, answer) is some(cancellation) {
+    @withdraw(cancellation, alert_was_rejected)
+  }
 }
 
 // The pause holds back every message, or a less urgent one would overtake this one.
@@ -150,6 +156,6 @@ fn Station.withdraw_unmatched(edit self) {
 // Writes an entry to the log, and shows it to the operator.
 fn Station.report(edit self, event: Event, message: Message, detail: Str = "") {
   entry = Entry { at: Clock.now(), event, message, detail }
-  @log.write(entry)
+  as_cleanup(() => @log.write(entry))  // An answer is logged even if the run is being canceled.
   Console.print(entry.line())
 }
