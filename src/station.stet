@@ -36,8 +36,33 @@ pub fn open(log_path: Path, limit: Limit) -> Station {
 // Returns when the input has ended, and every message has been answered or withdrawn. It fails if
 // it's canceled, or if the log can't be written.
 pub fn Station.run(edit self, edit operator: Input) {
+  // A cancellation is only submitted after the relay has acknowledged its alert, in this run or an
+  // earlier one.
+  claim before Relay.submit(sent) {
+    if sent.kind == :cancellation {
+      (old @outbox).answers.get(sent.alert()) == :acknowledged
+        or Relay.submit(sent.alert()) returned :ok(:acknowledged(_))
+    }
+  }
+
+  // Each submission is the outbox's latest choice, and the pace has just allowed it, having counted
+  // all the others.
+  claim before Relay.submit(sent) { last Outbox.next returned some(chosen) and chosen == sent }
+  claim before Relay.submit(_) {
+    last Pace.delay returned none and Pace.count.calls.size == Relay.submit.calls.size
+  }
+
   var patience = 0s
   loop {
+    invariant every message: Message {
+      if @outbox.answers.get(message) == :acknowledged {
+        (old @outbox).answers.get(message) == :acknowledged
+          or Relay.submit(message) returned :ok(:acknowledged(_))
+      }
+    }
+
+    invariant Pace.count.calls.size == Relay.submit.calls.size
+
     // The choice is made afresh after every wait, so a late message can still go first.
     @take_lines(edit operator, patience)
     if tasks.is_canceled() { fail Canceled {} }
