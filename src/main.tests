@@ -187,6 +187,24 @@ test "a submission that a signal cuts off is logged, and is unfinished" {
   })
 }
 
+test "an alert that was cut off has to be filed again before it can be canceled" {
+  message = alert(1, :distress)
+  with_inbox(lines([message]), () => {
+    set_peer("relay", :stall)
+    process = start_command("inbox {flags}")
+    wait(10s)
+    process.signal(:kill)
+    _ = process.wait_for_exit(1s)
+    set_peer("relay", :ok)
+
+    alone = run_command(flags, lines([cancel(message)]))
+    expect alone.exit_code == 1
+    expect alone.stdout.ends_with("its alert is neither waiting nor acknowledged\n")
+    expect run_command(flags, lines([cancel(message), message])).exit_code == 0
+    expect Peers.received.last() == "cancellations 232001231"
+  })
+}
+
 test "if the log can't be written, the run stops and lists what's unfinished" {
   message = alert(1, :distress)
   with_inbox(lines([message]), () => {

@@ -174,7 +174,7 @@ fn Station.withdraw(edit self, cancellation: Message, reason: Str) {
 // Once nothing can be submitted, all that's left are cancellations of alerts that never came.
 fn Station.withdraw_unmatched(edit self) {
   for cancellation in @outbox.waiting.keys() {
-    @withdraw(cancellation, "its alert was never filed")
+    @withdraw(cancellation, "its alert is neither waiting nor acknowledged")
   }
 }
 

@@ -112,7 +112,8 @@ test "the cancellation of a rejected alert is withdrawn" {
 
 test "the cancellation of an alert that never comes is withdrawn" {
   expect run_watch([cancel(alert(1, :distress))], 10) == Watch { seconds: [], has_failures: true }
-  expect logged(:withdrawn) == ["CANCEL {alert(1, :distress).line()} | its alert was never filed"]
+  expect logged(:withdrawn)
+    == ["CANCEL {alert(1, :distress).line()} | its alert is neither waiting nor acknowledged"]
 }
 
 test "nothing is submitted during a pause that the relay asks for" {
