@@ -1,4 +1,4 @@
-// coastal-relay [FILE] --limit N --log LOG [--timeout DURATION]
+// coastal-relay [FILE] --limit N --log LOG [--timeout TIME]
 //
 // RELAY_URL says where the relay is.
 import cli
