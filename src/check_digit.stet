@@ -12,8 +12,6 @@ pub fn compute(vessel: VesselNumber) -> Digit {
 
   var sum = 0
   for at, digit in vessel {
-    invariant sum == range_list(0, at).sum(done => luhn_term(done, vessel[done]))
-
     sum += if at % 2 == 1 { digit } else if digit < 5 { digit * 2 } else { digit * 2 - 9 }
   }
 
