@@ -36,7 +36,11 @@ pub spec fn recent_count(ends: [MonotonicTime], now: Int) -> Int {
   ends.count(end => now - micros_of(end) <= 60_000_000)
 }
 
-pub fn Pace.new(limit: Limit) -> Pace { Pace { limit, window: Window.new() } }
+pub fn Pace.new(limit: Limit) -> Pace {
+  claim result.limit == limit
+
+  Pace { limit, window: Window.new() }
+}
 
 // Returns how long the next submission has to wait, or none if it may start now.
 pub fn Pace.delay(self, now: MonotonicTime) -> Duration? {
