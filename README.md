@@ -41,4 +41,4 @@ A 2xx with `{"receipt":"…"}` acknowledges it, and a 422 with `{"reason":"…"}
 - Reading lines, records and the relay's replies, and that new lines are queued before each choice.
 - That the limiter is given the right times, so that the relay sees no more than its limit.
 - Pauses, resubmissions, exit codes, and that every message ends up answered or reported.
-- Writing the log, and getting earlier runs' answers and submissions back from it, including after a kill, a power cut or a disk error.
+- Writing the log, and getting earlier runs' answers and submissions back from it, including after a kill, a power cut or a disk error. The log's newest lines can still be lost if a sync fails, the run is killed just then, and the power fails later.
