@@ -27,5 +27,6 @@
 - Every attempt counts against the limit, even one that couldn't connect, until 61 seconds after it ended.
 - After a deferral, nothing is submitted for 1, 2, 4 and then 8 seconds, or for as long as the relay asks if that's longer, up to a day. A new run doesn't keep an earlier run's pause.
 - The limit holds across runs that use the same log, unless the date is set forward between them. A run refuses to start while another has the log.
+- A run copies the log as it starts, so it needs room for that, and permission to write in the log's folder.
 - A damaged line in the log is reported at the start of each run, and ignored. Moving or editing the log during a run stops the run.
 - Waiting messages aren't saved. A run that's killed, or loses power, can't list them.

@@ -15,7 +15,7 @@ That submits the distress alert, then its cancellation, and then the safety mess
 
 A **record** has a nine-digit vessel number, a latitude and longitude in degrees, a category (DISTRESS, URGENCY or SAFETY), an RFC 3339 time, and the Luhn check digit of the vessel number. A malformed one is refused with a reason. To cancel a false alert, write CANCEL and repeat its record.
 
-The **log** gets a line for each submission, and one when a message is acknowledged, rejected, deferred or withdrawn. Use the same log for every run, since it's how a run knows what earlier ones submitted. If a run is stopped, give the next one the same lines, and it skips those that were answered.
+The **log** gets a line for each submission, and one when a message is acknowledged, rejected, deferred or withdrawn. Use the same log for every run, since it's how a run knows what earlier ones submitted. If a run is stopped, give the next one the same lines, and it skips those that were answered. Each run replaces the log with a fresh copy as it starts, so follow it with `tail -F`.
 
 | Exit code | Meaning |
 |-|-|
@@ -41,4 +41,4 @@ A 2xx with `{"receipt":"…"}` acknowledges it, and a 422 with `{"reason":"…"}
 - Reading lines, records and the relay's replies, and that new lines are queued before each choice.
 - That the limiter is given the right times, so that the relay sees no more than its limit.
 - Pauses, resubmissions, exit codes, and that every message ends up answered or reported.
-- Writing the log, and getting earlier runs' answers and submissions back from it, including after a kill, a power cut or a disk error. The log's newest lines can still be lost if a sync fails, the run is killed just then, and the power fails later.
+- Writing the log, and getting earlier runs' answers and submissions back from it, including after a kill, a power cut or a disk error.

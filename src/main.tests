@@ -149,17 +149,28 @@ test "of runs that start at once, one gets the log and the others are refused" {
   })
 }
 
-// The fake relay checks the limit and the order of cancellations at each call.
-test "whatever fails, running again finishes the job" {
+// Runs `first_run`, which adds faults, and then runs the command again. The fake relay checks the
+// order of cancellations, and `with_inbox` checks the limit.
+fn check_rerun(first_run: fn() -> CommandResult) {
   messages = [cancel(alert(1, :distress)), alert(2, :safety), alert(1, :distress)]
   with_inbox(lines(messages), () => {
-    _ = simulate(() => run_command("inbox {flags}"))
+    _ = first_run()
     expect run_command("inbox {flags}").exit_code == 0
     expect Peers.received.has("cancellations 232001231") and Peers.received.has("alerts 232001232")
     for message in messages {
       expect log_entries().has("acknowledged {message.line()} | R-1")
     }
   })
+}
+
+test "whatever fails, running again finishes the job" {
+  check_rerun(() => simulate(() => run_command("inbox {flags}")))
+}
+
+test "a line that a failed sync left in the log doesn't lose acknowledgments at a power cut" {
+  second_fault = each("crash(Disk.truncate_and_reopen, 1)", "error(Disk.size, 1, failed(other))")
+  faults = "error(Disk.sync_yielding, {each(1..=7)}, failed(other)), {second_fault}, late_power_loss(after_failed_sync, 1)"
+  check_rerun(() => simulate(replay: faults, () => run_command("inbox {flags}")))
 }
 
 test "a signal stops the run, and lists what's unfinished" {

@@ -35,16 +35,22 @@ pub unique type WatchLog { appender: io.Appender }
 
 // Fails with `busy` if another run has the log.
 pub fn open(path: Path) -> WatchLog {
-  var appender = io.open_appender(path, wait: 0s)
+  found = io.open_appender(path, wait: 0s)
 
-  // A crash may have left part of a line.
-  if appender.size > 0 and appender.file.read_exact(appender.size - 1, 1) != "\n".bytes {
-    appender.add("\n")
+  // After an earlier run's sync has failed, the log may read back whole and yet not be on the disk.
+  // Nothing shows that, and syncing again doesn't mend it, so each run starts from a new copy.
+  if found.size > 0 {
+    io.save_with(path, add => {
+      found.file.read_with(piece => add(piece))
+
+      // A crash may have left part of a line.
+      if found.file.read_exact(found.size - 1, 1) != "\n".bytes { add("\n") }
+    })
+
+    return WatchLog { appender: io.open_appender(path, wait: 0s) }
   }
 
-  // This run will rely on the last entry, which a run that was killed may not have synced.
-  appender.sync()
-  WatchLog { appender }
+  WatchLog { appender: found }
 }
 
 // The entry is on the disk when this returns.
